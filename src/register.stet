@@ -19,6 +19,13 @@ pub fn Register.fits(self, code: Int) -> Bool {
   @lowest_code() <= code <= @highest_code()
 }
 
+pub fn Register.range_text(self) -> Text { "{@lowest_code()} to {@highest_code()}" }
+
+// The codes needn't fit the register, so their difference may not fit an Int.
+pub fn Register.allows_step(self, from: Int, to: Int) -> Bool {
+  -@max_step <= i128(to) - i128(from) <= @max_step
+}
+
 // Returns the register's bits as an unsigned number.
 pub fn Register.encode(self, code: Int) -> Int {
   proved require fits_width(code, @width)

@@ -1,0 +1,23 @@
+// What the table and the day's log have in common: lines of fields, and temperatures.
+
+// Degrees Celsius. Four places hold the sixteenths of a degree that many sensors report.
+pub type Degrees = Decimal(4)
+pub type Celsius = Degrees where it >= -273.15
+
+// Returns a line's fields, which spaces or tabs separate. A # starts a comment.
+pub fn split(line: Str) -> List<Str> { line.cut('#').0.words().list() }
+
+pub fn read_celsius(word: Str) -> Celsius? { Celsius.of(try Degrees.read(word)) }
+
+pub const celsius_rule = "has to be in °C, with at most 4 decimal places, and not below -273.15"
+
+pub fn celsius_text(temperature: Celsius) -> Text {
+  "{temperature.text().without_trailing_zeros()} °C"
+}
+
+expect split(" 25\t-3  40 # cold # soak") == ["25", "-3", "40"]
+expect split("# 25 -3 40").is_empty()
+expect read_celsius("-273.15") == -273.15
+expect read_celsius(each("-273.1501", "25.00001", "25,5", "warm")) is none
+expect celsius_text(25.0625) == "25.0625 °C"
+expect celsius_text(-40) == "-40 °C"
