@@ -55,6 +55,13 @@ pub fn at(trims: Table, temperature: Celsius) -> Drift? {
     }
   }
 
+  claim if result is some(drift) {
+    match drift.source {
+      :at_row(row) => trims.rows.has(row)
+      :between(colder, warmer) => trims.rows.has(colder) and trims.rows.has(warmer)
+    }
+  }
+
   index = trims.rows.partition_point(row => row.temperature < temperature)
   warmer = try trims.rows.get(index)
   if warmer.temperature == temperature {
