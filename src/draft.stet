@@ -1,0 +1,31 @@
+// An edit that wasn't saved, kept beside the table with the reasons.
+import io
+
+const reason_mark = "# NOT SAVED: "
+
+// The reasons go last, as comments, so that their line numbers are right for the draft too.
+pub fn with_reasons(typed: Str, reasons: [Text]) -> Text {
+  claim result.starts_with(typed)
+
+  var notes = ""
+  if not typed.is_empty() and not typed.ends_with("\n") { notes.add("\n") }
+  for reason in reasons { notes.add("{reason_mark}{reason}\n") }
+  typed + notes
+}
+
+// Saves a draft under the first free name, and returns that. No earlier draft is replaced, since it
+// may be someone's only copy.
+pub fn keep(table_path: Path, text: Str) -> Path fails io.Error {
+  claim never uses files except [io.save_new]
+  claim if succeeds {
+    any io.save_new(path, saved, _) returned _ { path == result and saved == text.bytes }
+  }
+
+  var number = 0
+  loop {
+    number += 1
+    path: Path = "{table_path}.draft-{number}"
+    io.save_new(path, text) catch io.Error { reason: :exists, .. } { continue }
+    return path
+  }
+}
