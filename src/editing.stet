@@ -1,0 +1,84 @@
+// One visit to the editor, which ends with a saved table or a kept draft.
+import exec
+import file_changes { Snapshot }
+import io
+import user
+import ./draft
+import ./register { Register }
+import ./trim_table { Table }
+
+const new_table = """
+  # One row on each line, from the coldest to the warmest, as in: 25.5 -3 120
+  # temperature (°C)   trim code   residual error (ppb)
+
+  """
+
+pub data Accepted { trims: Table, is_changed: Bool }
+
+// The edit ended with no text to check.
+pub type NoEdit =
+  | file(io.Error)
+  | no_editor
+  | editor_failed(exec.ExitStatus)
+  | editor_left_draft(Path, exec.ExitStatus)
+  | nothing_typed
+
+// The edit was rejected, or the table couldn't be written.
+pub type NotSaved { pub reasons: List<Text>, pub draft: Draft }
+
+// If the draft couldn't be written either, its text is the only copy of what was typed.
+pub type Draft = kept(Path) | unwritten(Text, io.Error)
+
+// `folder` is the table's. The editor works there, so that its file is beside the table if this
+// program is killed meanwhile.
+pub fn edit_table(path: Path, folder: Path, register: Register) -> Accepted
+    fails NoEdit | NotSaved {
+  original = file_changes.snapshot(path) catch e { fail NoEdit.file(e) }
+  opened: Str = if original.bytes is some(bytes) {
+    bytes.utf8() else fail NoEdit.file(io.error(path, :not_utf8))
+  } else {
+    new_table
+  }
+
+  typed = run_editor(opened, folder)
+  if original.bytes is none and typed == new_table { fail NoEdit.nothing_typed }
+  save_or_keep(path, original, typed, register)
+}
+
+fn run_editor(text: Str, folder: Path) -> Text fails NoEdit {
+  ending = user.any_editor(text, folder, ".trim") catch e { fail NoEdit.file(e) }
+  match take ending {
+    :saved(typed) => typed
+    :no_editor => fail NoEdit.no_editor
+    :failed(status) => fail NoEdit.editor_failed(status)
+    :draft_left(left, status) => fail NoEdit.editor_left_draft(left, status)
+  }
+}
+
+fn save_or_keep(path: Path, original: Snapshot, typed: Str, register: Register) -> Accepted
+    fails NotSaved {
+  trims = trim_table.read(typed, register) catch rejected {
+    fail keep_draft(path, typed, rejected.problems.map(problem => problem.reason(register)))
+  }
+
+  if original.bytes is some(bytes) and bytes == typed.bytes {
+    return Accepted { trims, is_changed: false }
+  }
+
+  original.replace_if_unchanged(path, typed) catch e {
+    fail keep_draft(path, typed, [why_unwritten(e)])
+  }
+
+  Accepted { trims, is_changed: true }
+}
+
+fn why_unwritten(failure: io.Error) -> Text {
+  if failure.reason is :changed { return "someone else changed the table while it was open" }
+  "the table couldn't be written: {failure.unquoted()}"
+}
+
+fn keep_draft(path: Path, typed: Str, take reasons: List<Text>) -> NotSaved {
+  text = draft.with_reasons(typed, reasons)
+  kept = draft.keep(path, text) catch e { return NotSaved { reasons, draft: :unwritten(text, e) } }
+  NotSaved { reasons, draft: :kept(kept) }
+}

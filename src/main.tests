@@ -1,0 +1,140 @@
+// These tests run the real main on a simulated machine.
+import server/scenarios { CommandResult, read_file, run_command, write_file }
+
+const original = "# part 7\r\n0 -3 -200\r\n40  0  200"
+const edited = "0 -3 -100\n40 1 60\n"
+const too_steep = "0 -3 -100\n40 2 60\n"
+const step_reason = "line 2: the step from code -3 to 2 is more than the largest allowed, 4"
+
+// Stands in for the shell that runs the editor. It copies what it's given to the file `opened`, and
+// replaces that with the file that TYPES names, if any.
+fn fake_editor(_program: Str) -> u8 {
+  play_editor() catch _ { return 99 }
+  if Env.get("QUITS") is none { 0 } else { 1 }
+}
+
+fn play_editor() {
+  file = Env.get("APP_FILE") else panic("user.any_editor gives its shell the file in APP_FILE")
+  io.save("opened", io.read("{file}"))
+  if Env.get("TYPES") is some(typed) { io.save("{file}", io.read("{typed}")) }
+}
+
+fn with_tool(scene: fn()) {
+  scenarios.run(
+    main,
+    autostart: false,
+    settings: ["EDITOR=fake"],
+    files: [
+      ("part", original),
+      ("day", "05:30 1\n14:00 30\n"),
+      ("edited", edited),
+      ("too_steep", too_steep),
+    ],
+    other_programs: fake_editor,
+    scene,
+  )
+}
+
+fn command(variables: Str, operands: Str = "part day") -> Text {
+  "{variables} {operands} --bits 8 --max-step 4"
+}
+
+test "a good edit is saved as typed, and the day is reported" with scenarios {
+  with_tool(() => {
+    expect run_command(command("TYPES=edited")) == CommandResult {
+      stdout: """
+        worst drift: -96 ppb in hour 5 (05:30:00, 1 °C)
+          between 0 °C: code -3 (0b11111101), -100 ppb
+              and 40 °C: code 1 (0b00000001), +60 ppb
+
+        """,
+      stderr: "trim: part: saved, 2 rows\n",
+    }
+
+    expect read_file("opened") == original
+    expect read_file("part") == edited
+    expect read_file("part.draft-1") is none
+  })
+}
+
+test "a table that's left alone is still checked and reported" with scenarios {
+  with_tool(() => {
+    result = run_command(command(""))
+    expect (result.exit_code, result.stderr) == (0, "trim: part: unchanged, 2 rows\n")
+    expect result.stdout.starts_with("worst drift: -190 ppb in hour 5")
+    expect run_command("part day --bits 2 --max-step 4").exit_code == 1
+  })
+}
+
+test "a rejected edit leaves the table alone, and is kept with its reasons" with scenarios {
+  with_tool(() => {
+    expect run_command(command("TYPES=too_steep")) == CommandResult {
+      exit_code: 1,
+      stderr: """
+        trim: part: your edit wasn't saved
+          {step_reason}
+        trim: your draft is in ./part.draft-1
+
+        """,
+    }
+
+    expect read_file("part") == original
+    expect read_file("part.draft-1") == "{too_steep}# NOT SAVED: {step_reason}\n"
+  })
+}
+
+test "a new table is made only if rows are typed" with scenarios {
+  with_tool(() => {
+    expect run_command(command("", "new day"))
+      == CommandResult { exit_code: 2, stderr: "trim: no rows were typed, so no table was made\n" }
+    expect run_command(command("TYPES=too_steep", "new day")).exit_code == 1
+    expect read_file("new") is none
+    expect run_command(command("TYPES=edited", "new day")).exit_code == 0
+    expect read_file("new") == edited
+  })
+}
+
+test "an editor that fails saves nothing, and what it wrote is kept" with scenarios {
+  with_tool(() => {
+    message = "trim: the editor exited with 1, so nothing was saved"
+    expect run_command(command("QUITS=1")) == CommandResult { exit_code: 2, stderr: "{message}\n" }
+
+    result = run_command(command("QUITS=1 TYPES=edited"))
+    expect result.exit_code == 2
+    left = result.stderr.strip_prefix("{message}. Your draft is in ") else panic("{result.stderr}")
+    expect read_file(left.trim()) == edited
+    expect read_file("part") == original
+  })
+}
+
+test "the editor isn't opened if the run can't work" with scenarios {
+  with_tool(() => {
+    write_file("binary", [0xff, 0xfe])
+    expect run_command(command("EDITOR="))
+      == CommandResult { exit_code: 2, stderr: "trim: set VISUAL or EDITOR to your editor\n" }
+    expect run_command(command("", "binary day")).exit_code == 2
+    expect run_command(command("", "no_folder/part day")).exit_code == 2
+    expect run_command("part day --bits 33 --max-step 4").exit_code == 2
+    expect run_command("part day --bits 8").exit_code == 2
+    expect read_file("opened") is none
+  })
+}
+
+test "a day that can't be reported in full doesn't undo the save" with scenarios {
+  with_tool(() => {
+    expect run_command(command("TYPES=edited", "part missing")) == CommandResult {
+      exit_code: 3,
+      stderr: "trim: part: saved, 2 rows\ntrim: missing: no such file or folder\n",
+    }
+
+    expect read_file("part") == edited
+
+    write_file("day", "05:30 1\n25:00 30\n")
+    damaged = run_command(command(""))
+    expect damaged.exit_code == 3 and damaged.stderr.contains("day: line 2: the time")
+
+    write_file("day", "05:30 1\n14:00 41\n")
+    partial = run_command(command(""))
+    expect partial.exit_code == 3 and partial.stdout.contains("unknown drift: 1 of 2")
+  })
+}
