@@ -13,6 +13,13 @@ pub fn with_reasons(typed: Str, reasons: [Text]) -> Text {
   typed + notes
 }
 
+// Removes the reasons that a draft was opened with, now that they're out of date. One that the
+// technician has changed is theirs, and stays.
+pub fn without_old_reasons(typed: Str, opened: Str) -> Text {
+  old_reasons = Set.of(opened.lines().filter(line => line.starts_with(reason_mark)))
+  typed.split('\n').filter(line => not old_reasons.has(line.trim_suffix("\r"))).join("\n")
+}
+
 // Saves a draft under the first free name, and returns that. No earlier draft is replaced, since it
 // may be someone's only copy.
 pub fn keep(table_path: Path, text: Str) -> Path fails io.Error {

@@ -3,6 +3,21 @@ import system { FakeDisk }
 expect with_reasons(each("0 9\n", "0 9"), ["a", "b"]) == "0 9\n# NOT SAVED: a\n# NOT SAVED: b\n"
 expect with_reasons("", ["a"]) == "# NOT SAVED: a\n"
 
+test "only the reasons that a draft was opened with are removed" {
+  opened = "0 9\n# NOT SAVED: a\n# NOT SAVED: b\n"
+  expect without_old_reasons(opened, opened) == "0 9\n"
+  expect without_old_reasons("0 9\r\n# NOT SAVED: a\r\n", opened) == "0 9\r\n"
+  expect without_old_reasons("# NOT SAVED: a\n# NOT SAVED: b, ask Ann\n0 9", opened)
+    == "# NOT SAVED: b, ask Ann\n0 9"
+}
+
+test "a draft without its reasons is what was typed" (text: Text) {
+  typed = "{text}\n"
+  if typed.contains(reason_mark) { return }
+  opened = with_reasons(typed, ["a", "b"])
+  expect without_old_reasons(opened, opened) == typed
+}
+
 test "each draft gets a name of its own" with Fs, Disk, FileInfo, FileControl = FakeDisk.new() {
   expect keep("part", "first").display() == "./part.draft-1"
   expect keep("part", "second").display() == "./part.draft-2"

@@ -30,19 +30,30 @@ pub type NotSaved { pub reasons: List<Text>, pub draft: Draft }
 pub type Draft = kept(Path) | unwritten(Text, io.Error)
 
 // `folder` is the table's. The editor works there, so that its file is beside the table if this
-// program is killed meanwhile.
-pub fn edit_table(path: Path, folder: Path, register: Register) -> Accepted
+// program is killed meanwhile. `resume` is a draft to open in place of the table's own text.
+pub fn edit_table(path: Path, folder: Path, resume: Path?, register: Register) -> Accepted
     fails NoEdit | NotSaved {
   original = file_changes.snapshot(path) catch e { fail NoEdit.file(e) }
-  opened: Str = if original.bytes is some(bytes) {
-    bytes.utf8() else fail NoEdit.file(io.error(path, :not_utf8))
+  typed = if resume is some(draft_path) {
+    edit_draft(draft_path, folder)
+  } else if original.bytes is some(bytes) {
+    run_editor(bytes.utf8() else fail NoEdit.file(io.error(path, :not_utf8)), folder)
   } else {
-    new_table
+    edit_new_table(folder)
   }
 
-  typed = run_editor(opened, folder)
-  if original.bytes is none and typed == new_table { fail NoEdit.nothing_typed }
   save_or_keep(path, original, typed, register)
+}
+
+fn edit_draft(draft_path: Path, folder: Path) -> Text fails NoEdit {
+  opened = io.read_text(draft_path) catch e { fail NoEdit.file(e) }
+  draft.without_old_reasons(run_editor(opened, folder), opened)
+}
+
+fn edit_new_table(folder: Path) -> Text fails NoEdit {
+  typed = run_editor(new_table, folder)
+  if typed == new_table { fail NoEdit.nothing_typed }
+  typed
 }
 
 fn run_editor(text: Str, folder: Path) -> Text fails NoEdit {

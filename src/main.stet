@@ -1,4 +1,4 @@
-// trim TABLE DAY --bits N --max-step N
+// trim TABLE DAY --bits N --max-step N [--resume DRAFT]
 import cli
 import exec
 import io
@@ -14,10 +14,15 @@ data Options {
   day_file: cli.File,    // readings of time (HH:MM) and temperature (°C)
   bits: Width,           // the width of the signed trim register
   max_step: Step,        // the most that neighboring rows' codes may differ
+  resume: cli.File?,     // open this draft in place of the saved rows
 }
 
 Options is cli.Cli {
-  table_file as "TABLE", day_file as "DAY", bits as "--bits N", max_step as "--max-step N"
+  table_file as "TABLE",
+  day_file as "DAY",
+  bits as "--bits N",
+  max_step as "--max-step N",
+  resume as "--resume DRAFT"
 }
 
 const exit_not_saved: u8 = 1
@@ -29,7 +34,7 @@ fn main() -> u8 {
   path = options.table_file.path()
   folder: Path = "{options.table_file.setting().parent_folder()}"
   register = Register { width: options.bits, max_step: options.max_step }
-  accepted = editing.edit_table(path, folder, register) catch failure {
+  accepted = editing.edit_table(path, folder, options.resume?.path(), register) catch failure {
     return match failure {
       NoEdit(why) => stop(exit_no_edit, explain(why))
       NotSaved(not_saved) => report_not_saved(path, not_saved)
@@ -59,7 +64,7 @@ fn report_not_saved(path: Path, not_saved: NotSaved) -> u8 {
   say("{path.display()}: your edit wasn't saved")
   for reason in not_saved.reasons { io.print_error("  {reason}") }
   match not_saved.draft {
-    :kept(kept) => say("your draft is in {kept.display()}")
+    :kept(kept) => say(where_draft_is(kept))
     :unwritten(text, failure) => {
       say("your draft couldn't be kept, so it's printed instead: {failure.unquoted()}")
       io.write_stdout(text) catch _ { io.print_error(text) }
@@ -75,9 +80,13 @@ fn explain(why: NoEdit) -> Text {
     :no_editor => "set VISUAL or EDITOR to your editor"
     :editor_failed(status) => "the editor {ending(status)}, so nothing was saved"
     :editor_left_draft(left, status) =>
-      "the editor {ending(status)}, so nothing was saved. Your draft is in {left.display()}"
+      "the editor {ending(status)}, so nothing was saved\ntrim: {where_draft_is(left)}"
     :nothing_typed => "no rows were typed, so no table was made"
   }
+}
+
+fn where_draft_is(kept: Path) -> Text {
+  "your draft is in {kept.display()}, which --resume will open"
 }
 
 fn ending(status: exec.ExitStatus) -> Text {

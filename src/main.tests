@@ -73,13 +73,38 @@ test "a rejected edit leaves the table alone, and is kept with its reasons" with
       stderr: """
         trim: part: your edit wasn't saved
           {step_reason}
-        trim: your draft is in ./part.draft-1
+        trim: your draft is in ./part.draft-1, which --resume will open
 
         """,
     }
 
     expect read_file("part") == original
     expect read_file("part.draft-1") == "{too_steep}# NOT SAVED: {step_reason}\n"
+  })
+}
+
+test "a draft can be resumed, rejected again, and mended" with scenarios {
+  with_tool(() => {
+    first_draft = "{too_steep}# NOT SAVED: {step_reason}\n"
+    expect run_command(command("TYPES=too_steep")).exit_code == 1
+
+    write_file("typed", "{first_draft}50 1\n")
+    expect run_command(command("TYPES=typed", "part day --resume part.draft-1")).exit_code == 1
+    expect read_file("opened") == first_draft
+    second_draft = read_file("part.draft-2") else panic("there's no second draft")
+    expect second_draft.lines()[2..] == [
+      "50 1",
+      "# NOT SAVED: {step_reason}",
+      "# NOT SAVED: line 3: expected a temperature, a code and an error, but found 2 fields",
+    ]
+
+    expect read_file("part") == original
+
+    write_file("typed", second_draft.replace("40 2 60\n50 1\n", "40 1 60\n"))
+    expect run_command(command("TYPES=typed", "part day --resume part.draft-2")).exit_code == 0
+    expect read_file("part") == edited
+    expect read_file("part.draft-1") == first_draft
+    expect read_file("part.draft-2") == second_draft
   })
 }
 
@@ -101,8 +126,9 @@ test "an editor that fails saves nothing, and what it wrote is kept" with scenar
 
     result = run_command(command("QUITS=1 TYPES=edited"))
     expect result.exit_code == 2
-    left = result.stderr.strip_prefix("{message}. Your draft is in ") else panic("{result.stderr}")
-    expect read_file(left.trim()) == edited
+    left =
+      result.stderr.strip_prefix("{message}\ntrim: your draft is in ") else panic("{result.stderr}")
+    expect read_file(left.cut(',').0) == edited
     expect read_file("part") == original
   })
 }
@@ -114,6 +140,7 @@ test "the editor isn't opened if the run can't work" with scenarios {
       == CommandResult { exit_code: 2, stderr: "trim: set VISUAL or EDITOR to your editor\n" }
     expect run_command(command("", "binary day")).exit_code == 2
     expect run_command(command("", "no_folder/part day")).exit_code == 2
+    expect run_command(command("", "part day --resume missing")).exit_code == 2
     expect run_command("part day --bits 33 --max-step 4").exit_code == 2
     expect run_command("part day --bits 8").exit_code == 2
     expect read_file("opened") is none
