@@ -84,8 +84,11 @@ fn save_or_keep(path: Path, original: Snapshot, typed: Str, register: Register) 
 }
 
 fn why_unwritten(failure: io.Error) -> Text {
-  if failure.reason is :changed { return "someone else changed the table while it was open" }
-  "the table couldn't be written: {failure.unquoted()}"
+  match failure.reason {
+    :changed => "someone else changed the table while it was open"
+    :other => "the disk failed, so the table may hold the old rows or these: {failure.unquoted()}"
+    else => "the table couldn't be written: {failure.unquoted()}"
+  }
 }
 
 fn keep_draft(path: Path, typed: Str, take reasons: List<Text>) -> NotSaved {

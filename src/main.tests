@@ -1,4 +1,6 @@
 // These tests run the real main on a simulated machine.
+import sim
+import tasks
 import server/scenarios { CommandResult, read_file, run_command, write_file }
 
 const original = "# part 7\r\n0 -3 -200\r\n40  0  200"
@@ -7,7 +9,8 @@ const too_steep = "0 -3 -100\n40 2 60\n"
 const step_reason = "line 2: the step from code -3 to 2 is more than the largest allowed, 4"
 
 // Stands in for the shell that runs the editor. It copies what it's given to the file `opened`, and
-// replaces that with the file that TYPES names, if any.
+// replaces that with the file that TYPES names, if any. LINGERS keeps it open for a minute, and
+// QUITS makes it fail.
 fn fake_editor(_program: Str) -> u8 {
   play_editor() catch _ { return 99 }
   if Env.get("QUITS") is none { 0 } else { 1 }
@@ -17,6 +20,7 @@ fn play_editor() {
   file = Env.get("APP_FILE") else panic("user.any_editor gives its shell the file in APP_FILE")
   io.save("opened", io.read("{file}"))
   if Env.get("TYPES") is some(typed) { io.save("{file}", io.read("{typed}")) }
+  if Env.get("LINGERS") is not none { _ = tasks.sleep(1m) }
 }
 
 fn with_tool(scene: fn()) {
@@ -163,5 +167,83 @@ test "a day that can't be reported in full doesn't undo the save" with scenarios
     write_file("day", "05:30 1\n14:00 41\n")
     partial = run_command(command(""))
     expect partial.exit_code == 3 and partial.stdout.contains("unknown drift: 1 of 2")
+  })
+}
+
+// Returns once the editor holds what TYPES names, and has yet to close.
+fn start_editing(variables: Str) -> scenarios.HostProcess {
+  process = scenarios.start_command(command("LINGERS=1 {variables}"))
+  scenarios.wait(10s)
+  process
+}
+
+test "of two technicians editing at once, the slower gets a draft" with scenarios {
+  with_tool(() => {
+    write_file("other", "0 0 1\n40 0 1\n")
+    slower = start_editing("TYPES=edited")
+    expect run_command(command("TYPES=other")).exit_code == 0
+    expect slower.wait_for_exit(2m) == 1
+    expect read_file("part") == "0 0 1\n40 0 1\n"
+    expect read_file("part.draft-1")
+      == "{edited}# NOT SAVED: someone else changed the table while it was open\n"
+  })
+}
+
+test "however two runs interleave, each edit is saved or kept" with scenarios {
+  with_tool(() => {
+    (first, second) = each((edited, "0 0 1\n40 0 1\n"), (too_steep, "0 999 0\n"))
+    write_file("first", first)
+    write_file("second", second)
+    operation = each(1..=90)
+    pause = each(5s, 1m)
+    (paused, other) = sim.pause_at_file_operation(
+      operation,
+      pause,
+      () => run_command(command("TYPES=first")),
+      _ => run_command(command("TYPES=second")),
+    )
+
+    if operation == 90 { expect other is none }  // So no operation was left out.
+    meanwhile = other else return
+    drafts = ["part.draft-1", "part.draft-2"].filter_map(name => read_file(name))
+    for (result, typed) in [(paused, first), (meanwhile, second)] {
+      // A rename times out after 30 s, so only the long pause may force a draft to be printed.
+      is_printed = pause == 1m and result.stdout.starts_with(typed)
+      expect (result.exit_code == 1) == (is_printed or drafts.any(text => text.starts_with(typed)))
+      expect result.exit_code is 0 | 1
+    }
+
+    match (paused.exit_code, meanwhile.exit_code) {
+      (0, 0) => expect read_file("part") == first or read_file("part") == second
+      (0, _) => expect read_file("part") == first
+      (_, 0) => expect read_file("part") == second
+      else => expect first == too_steep and read_file("part") == original
+    }
+  })
+}
+
+test "if the disk fills up, the table is unchanged and the draft is printed" with scenarios {
+  with_tool(() => {
+    (name, typed) = each(("edited", edited), ("too_steep", too_steep))
+    process = start_editing("TYPES={name}")
+    scenarios.set_disk_fault(:full)
+    expect process.wait_for_exit(2m) == 1
+    expect process.stdout().starts_with("{typed}# NOT SAVED: ")
+    expect read_file("part") == original
+  })
+}
+
+test "whatever fails, the table is the old one or the new one" with scenarios {
+  with_tool(() => {
+    scenarios.check_all_or_nothing(command("TYPES=edited"), reads: [command("")], ignored_files: [
+      "opened",
+    ])
+  })
+}
+
+test "whatever fails, a rejected edit leaves the table alone" with scenarios {
+  with_tool(() => {
+    _ = simulate(() => run_command(command("TYPES=too_steep")))
+    expect read_file("part") == original
   })
 }
