@@ -112,6 +112,15 @@ test "a draft can be resumed, rejected again, and mended" with scenarios {
   })
 }
 
+test "a comment that wasn't saved as UTF-8 is rejected, and not quietly changed" with scenarios {
+  with_tool(() => {
+    write_file("latin1", concat(["# at 25 ", [0xb0], "C\n", edited]))
+    result = run_command(command("TYPES=latin1"))
+    expect result.exit_code == 1 and result.stderr.contains("line 1: a character was damaged")
+    expect read_file("part") == original
+  })
+}
+
 test "a new table is made only if rows are typed" with scenarios {
   with_tool(() => {
     expect run_command(command("", "new day"))

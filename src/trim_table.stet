@@ -21,6 +21,7 @@ pub spec fn may_follow(before: Row, row: Row, register: Register) -> Bool {
 }
 
 pub type Fault =
+  | not_utf8
   | wrong_field_count(Int)
   | bad_temperature
   | bad_code
@@ -42,6 +43,9 @@ pub fn read(text: Str, register: Register) -> Table fails Rejected {
   for index, line in text.lines() {
     invariant if problems.is_empty() { keeps_the_rules(rows, register) and previous == rows.last() }
 
+    // Bytes that aren't UTF-8 come back from the editor as U+FFFD. Saving that would quietly spoil
+    // a comment.
+    if line.contains("\u{fffd}") { problems.push(:on_line(index + 1, :not_utf8)) }
     words = fields.split(line)
     if words.is_empty() { continue }
     row = read_row(words, register) catch fault {
@@ -102,6 +106,7 @@ pub fn Problem.reason(self, register: Register) -> Text {
 
 fn Fault.reason(self, register: Register) -> Text {
   match self {
+    :not_utf8 => "a character was damaged, since the editor didn't save it as UTF-8"
     :wrong_field_count(count) =>
       "expected a temperature, a code and an error, but found {count.with_noun("field", "fields")}"
     :bad_temperature => "the temperature {fields.celsius_rule}"
