@@ -68,6 +68,20 @@ fn run_editor(text: Str, folder: Path) -> Text fails NoEdit {
 
 fn save_or_keep(path: Path, original: Snapshot, typed: Str, register: Register) -> Accepted
     fails NotSaved {
+  // A rejected edit never reaches the table.
+  claim if trim_table.read failed _ { Snapshot.replace_if_unchanged never called }
+
+  // What was typed is in the table, or else is passed on whole as a draft.
+  claim if succeeds {
+    (original.bytes is some(bytes) and bytes == typed.bytes)
+      or any Snapshot.replace_if_unchanged(_, saved_path, saved, _) returned _ {
+        saved_path == path and saved == typed.bytes
+      }
+  }
+
+  claim if fails { draft.keep called }
+  claim before draft.keep(beside, text) { beside == path and text.starts_with(typed) }
+
   trims = trim_table.read(typed, register) catch rejected {
     fail keep_draft(path, typed, rejected.problems.map(problem => problem.reason(register)))
   }

@@ -1,7 +1,9 @@
 // trim TABLE DAY --bits N --max-step N [--resume DRAFT]
 import cli
 import exec
+import file_changes { Snapshot }
 import io
+import user
 import ./day
 import ./editing { NoEdit, NotSaved }
 import ./register { Register, Step, Width }
@@ -24,6 +26,23 @@ Options is cli.Cli {
   max_step as "--max-step N",
   resume as "--resume DRAFT"
 }
+
+// The bytes that are saved have passed the checks, for the register on the command line.
+claim before Snapshot.replace_if_unchanged(_, _, saved, _) {
+  any trim_table.read(text, checked_for) returned _ {
+    text.bytes == saved and any cli.read<Options>(_, _, _, _, _) returned options {
+      checked_for.width == options.bits and checked_for.max_step == options.max_step
+    }
+  }
+}
+
+// Nothing else replaces or removes a file, apart from the editor's own temporary one.
+claim never uses files except [
+  files.read,
+  Snapshot.replace_if_unchanged,
+  io.save_new,
+  user.any_editor,
+]
 
 const exit_not_saved: u8 = 1
 const exit_no_edit: u8 = 2
