@@ -20,3 +20,25 @@
 5. Nothing that I typed is lost: an edit that isn't saved is kept as a draft, with the reasons.
 6. The drift between two rows comes from those two rows alone, and is never understated.
 7. No reading of the day drifts more than the one that's reported as the worst.
+
+## Other rules
+- The register is from 1 to 32 bits wide. A step is the plain difference of two codes, and doesn't
+  wrap around the register.
+- A table needs at least one row, and no two rows may share a temperature. A temperature can't be
+  below absolute zero.
+- A table is saved exactly as typed, comments and all. One that wasn't changed is checked, but isn't
+  written.
+- The worst drift is the one furthest from zero, fast or slow. Only recorded temperatures count, and
+  not those that the crystal passed through between readings.
+- A day with a bad line, or with no readings, gets no report. The first bad line is named.
+- Each draft takes the first free name of TABLE.draft-1, TABLE.draft-2 and so on. The program never
+  changes or removes one, even after it has been resumed and saved.
+- A resumed draft replaces the table, even if the table has changed since the draft was made. The
+  `# NOT SAVED:` lines that it was opened with are dropped, unless they were edited.
+- If someone else changes the table while the editor is open, theirs stays, and the edit becomes a
+  draft.
+- If a draft can't be written, it's printed on standard output.
+- If the editor exits with an error, or the program is killed while it's open, nothing is saved. What
+  the editor wrote stays in its own file in the table's folder, which `--resume` can open.
+- A table that isn't UTF-8 isn't opened. An edit that isn't is rejected, and its draft has U+FFFD in
+  place of the bad bytes.
