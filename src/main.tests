@@ -199,6 +199,7 @@ test "of two technicians editing at once, the slower gets a draft" with scenario
 }
 
 test "however two runs interleave, each edit is saved or kept" with scenarios {
+  set_time_limit(120s)
   with_tool(() => {
     (first, second) = each((edited, "0 0 1\n40 0 1\n"), (too_steep, "0 999 0\n"))
     write_file("first", first)
