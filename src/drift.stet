@@ -41,6 +41,19 @@ pub spec fn covers(rows: [Row], temperature: Celsius) -> Bool {
   rows.size > 0 and rows[0].temperature <= temperature <= rows[rows.size - 1].temperature
 }
 
+// Whether a drift names the row at this temperature, or the neighbors on either side of it, and is
+// what those rows alone give.
+pub spec fn comes_from_its_source(drift: Drift, rows: [Row], temperature: Celsius) -> Bool {
+  match drift.source {
+    :at_row(row) => rows.has(row) and row.temperature == temperature and drift.ppb == row.error
+    :between(colder, warmer) => (any i in 1..rows.size {
+      rows[i - 1] == colder and rows[i] == warmer
+    })
+      and colder.temperature < temperature < warmer.temperature
+      and is_interpolated(drift.ppb, colder, warmer, temperature)
+  }
+}
+
 // Returns none beyond the table's ends, where nothing was measured.
 pub fn at(trims: Table, temperature: Celsius) -> Drift? {
   claim (result is not none) == covers(trims.rows, temperature)
@@ -55,12 +68,7 @@ pub fn at(trims: Table, temperature: Celsius) -> Drift? {
     }
   }
 
-  claim if result is some(drift) {
-    match drift.source {
-      :at_row(row) => trims.rows.has(row)
-      :between(colder, warmer) => trims.rows.has(colder) and trims.rows.has(warmer)
-    }
-  }
+  claim if result is some(drift) { comes_from_its_source(drift, trims.rows, temperature) }
 
   index = trims.rows.partition_point(row => row.temperature < temperature)
   warmer = try trims.rows.get(index)

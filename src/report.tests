@@ -15,6 +15,14 @@ test "a drift between rows names both" {
   ]
 }
 
+test "the rows that are named are those on either side of the reading" {
+  expect report_of("05:30 19\n14:00 30").text.lines() == [
+    "worst drift: +74 ppb in hour 14 (14:00:00, 30 °C)",
+    "  between 20 °C: code 0 (0b000000), 0 ppb",
+    "      and 40.5 °C: code 2 (0b000010), +150 ppb",
+  ]
+}
+
 test "readings beyond the table leave the worst in doubt" {
   report = report_of("05:30 -2\n14:00 40.5\n15:00 44")
   expect not report.is_complete
