@@ -17,7 +17,8 @@ pub fn with_reasons(typed: Str, reasons: [Text]) -> Text {
 // technician has changed is theirs, and stays.
 pub fn without_old_reasons(typed: Str, opened: Str) -> Text {
   old_reasons = Set.of(opened.lines().filter(line => line.starts_with(reason_mark)))
-  typed.split('\n').filter(line => not old_reasons.has(line.trim_suffix("\r"))).join("\n")
+  lines = typed.split_inclusive('\n')
+  lines.filter(line => not old_reasons.has(line.trim_suffix("\n").trim_suffix("\r"))).join("")
 }
 
 // Saves a draft under the first free name, and returns that. No earlier draft is replaced, since it

@@ -11,6 +11,11 @@ test "only the reasons that a draft was opened with are removed" {
     == "# NOT SAVED: b, ask Ann\n0 9"
 }
 
+test "the line before a last reason keeps its ending, if the reason has none" {
+  row = each("0 9\n", "0 9\r\n")
+  expect without_old_reasons("{row}# NOT SAVED: a", "0 9\n# NOT SAVED: a\n") == row
+}
+
 test "a draft without its reasons is what was typed" (text: Text) {
   typed = "{text}\n"
   if typed.contains(reason_mark) { return }
