@@ -33,6 +33,44 @@ pub type Draft = kept(Path) | unwritten(Text, io.Error)
 // program is killed meanwhile. `resume` is a draft to open in place of the table's own text.
 pub fn edit_table(path: Path, folder: Path, resume: Path?, register: Register) -> Accepted
     fails NoEdit | NotSaved {
+  // The editor is opened once, on the very text of the draft or the table.
+  claim user.any_editor.calls.size <= 1
+  claim before user.any_editor(opened, _, _) {
+    if resume is some(draft_path) {
+      any io.read_text(from, _) returned text { from == draft_path and text == opened }
+    } else {
+      any file_changes.snapshot(from, _) returned seen {
+        from == path and opened.bytes == (seen.bytes else new_table.bytes)
+      }
+    }
+  }
+
+  // Someone else's change is noticed, since the table is compared with what it was before the edit.
+  claim before file_changes.snapshot(_, _) { not user.any_editor called }
+  claim before save_or_keep(to, original, _, _) {
+    to == path
+      and any file_changes.snapshot(from, _) returned seen { from == path and seen == original }
+  }
+
+  // What the editor left is passed on as it is, but for a resumed draft's old reasons.
+  claim before save_or_keep(_, _, typed, _) {
+    any user.any_editor(opened, _, _) returned :saved(left) {
+      typed == if resume is none { left } else { draft.without_old_reasons(left, opened) }
+    }
+  }
+
+  // No edit is dropped on the way, unless it's a new table that was left blank.
+  claim after user.any_editor(_, _, _) returned :saved(left) {
+    save_or_keep called or (resume is none and left == new_table)
+  }
+
+  // The caller is told how the edit really ended.
+  claim if fails NoEdit(_) { save_or_keep never called }
+  claim every save_or_keep(_, _, _, _) returned accepted { succeeds and result == accepted }
+  claim every save_or_keep(_, _, _, _) failed not_saved {
+    fails NotSaved(failure) and failure == not_saved
+  }
+
   original = file_changes.snapshot(path) catch e { fail NoEdit.file(e) }
   typed = if resume is some(draft_path) {
     edit_draft(draft_path, folder)

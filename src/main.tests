@@ -112,6 +112,50 @@ test "a draft can be resumed, rejected again, and mended" with scenarios {
   })
 }
 
+// What a tidy-minded change might smooth over: a byte-order mark, tabs, both line endings, blank
+// lines, spare spaces, control characters, an accent in two forms, and no last newline.
+const untidy =
+  "\u{feff}#\tPart 7 \r\n\r\n\n  0\t-3   -100\t\r\n# \u{0}\u{1b} é e\u{301}\n+40.0 0b00000001 60 "
+
+type Start = saved_table | new_table | resumed_draft
+
+test "the editor's text reaches the table or the draft byte for byte" with scenarios {
+  with_tool(() => {
+    start = each(Start.all)
+    is_good = each(true, false)
+    ending = each("", "\n", "\r\n\r\n")
+    typed = if is_good { "{untidy}{ending}" } else { "{untidy}\n50\t6\t0{ending}" }
+    old_reason = if start == :resumed_draft { "# NOT SAVED: old\r\n" } else { "" }
+    write_file("old_draft", "{untidy}\n{old_reason}")
+    write_file("typed", typed.replace_first("\n", "\n{old_reason}"))
+    if start == :new_table { scenarios.remove_file("part") }
+    before = read_file("part")
+
+    operands = if start == :resumed_draft { "part day --resume old_draft" } else { "part day" }
+    expect run_command(command("TYPES=typed", operands)).exit_code == if is_good { 0 } else { 1 }
+    if start == :resumed_draft { expect read_file("opened") == read_file("old_draft") }
+    if is_good {
+      expect read_file("part") == typed
+      expect run_command(command("")).stderr == "trim: part: unchanged, 2 rows\n"
+      expect read_file("opened") == typed
+    } else {
+      line_end = if ending.is_empty() { "\n" } else { "" }
+      reason = "line 7: the step from code 1 to 6 is more than the largest allowed, 4"
+      expect read_file("part.draft-1") == "{typed}{line_end}# NOT SAVED: {reason}\n"
+      expect read_file("part") == before
+    }
+  })
+}
+
+test "an edit that only changes spacing or line endings is saved" with scenarios {
+  with_tool(() => {
+    typed = each("{original}\n", original.replace("\r", ""), original.replace("  ", "\t"))
+    write_file("typed", typed)
+    expect run_command(command("TYPES=typed")).stderr == "trim: part: saved, 2 rows\n"
+    expect read_file("part") == typed
+  })
+}
+
 test "a comment that wasn't saved as UTF-8 is rejected, and not quietly changed" with scenarios {
   with_tool(() => {
     write_file("latin1", concat(["# at 25 ", [0xb0], "C\n", edited]))
