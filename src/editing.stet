@@ -104,6 +104,17 @@ fn run_editor(text: Str, folder: Path) -> Text fails NoEdit {
   }
 }
 
+// Whether what was typed, with the reasons, was written where the failure says, or is in the
+// failure.
+spec fn has_draft(not_saved: NotSaved, typed: Str) -> Bool {
+  any draft.with_reasons(text, reasons) returned whole {
+    text == typed and reasons == not_saved.reasons and match not_saved.draft {
+      :kept(at) => any draft.keep(_, written) returned kept { kept == at and written == whole }
+      :unwritten(unwritten, _) => unwritten == whole and draft.keep failed _
+    }
+  }
+}
+
 fn save_or_keep(path: Path, original: Snapshot, typed: Str, register: Register) -> Accepted
     fails NotSaved {
   // A rejected edit never reaches the table.
@@ -119,6 +130,31 @@ fn save_or_keep(path: Path, original: Snapshot, typed: Str, register: Register) 
 
   claim if fails { draft.keep called }
   claim before draft.keep(beside, text) { beside == path and text.starts_with(typed) }
+
+  // The table is only replaced if it's still the one that was opened.
+  claim before Snapshot.replace_if_unchanged(seen, to, saved, _) {
+    seen == original and to == path and saved == typed.bytes and seen.bytes != typed.bytes
+  }
+
+  // The rows that go on to the report are those that were typed.
+  claim if succeeds {
+    result.is_changed == (original.bytes != typed.bytes)
+      and any trim_table.read(text, checked_for) returned trims {
+        text == typed and checked_for == register and trims == result.trims
+      }
+  }
+
+  // An edit is only refused for its problems, all of which are given, or if the write failed.
+  claim if fails NotSaved(not_saved) {
+    Snapshot.replace_if_unchanged failed _
+      or any trim_table.read(text, checked_for) failed rejected {
+        text == typed
+          and checked_for == register
+          and not_saved.reasons == rejected.problems.map(problem => problem.reason(register))
+      }
+  }
+
+  claim if fails NotSaved(not_saved) { has_draft(not_saved, typed) }
 
   trims = trim_table.read(typed, register) catch rejected {
     fail keep_draft(path, typed, rejected.problems.map(problem => problem.reason(register)))

@@ -36,6 +36,16 @@ claim before Snapshot.replace_if_unchanged(_, _, saved, _) {
   }
 }
 
+// The table and the draft are those on the command line, and only `edit_table` replaces a file.
+claim before editing.edit_table(path, _, resume, _) {
+  any cli.read<Options>(_, _, _, _, _) returned options {
+    path == options.table_file.path() and resume == options.resume?.path()
+  }
+}
+
+claim never uses Snapshot.replace_if_unchanged except [editing.save_or_keep]
+claim never uses editing.save_or_keep except [editing.edit_table]
+
 // Nothing else replaces or removes a file, apart from the editor's own temporary one.
 claim never uses files except [
   files.read,
@@ -49,6 +59,14 @@ const exit_no_edit: u8 = 2
 const exit_no_full_report: u8 = 3
 
 fn main() -> u8 {
+  claim editing.edit_table.calls.size <= 1
+  claim (result == 1) == editing.edit_table failed NotSaved(_)
+
+  // A draft that couldn't be written is printed, since that's its only copy.
+  claim after editing.edit_table(_, _, _, _) failed NotSaved(not_saved) {
+    if not_saved.draft is :unwritten(text, _) { io.write_stdout(text.bytes) called }
+  }
+
   options = cli.read<Options>("trim") catch e { return cli.report(e) }
   path = options.table_file.path()
   folder: Path = "{options.table_file.setting().parent_folder()}"

@@ -242,6 +242,20 @@ test "of two technicians editing at once, the slower gets a draft" with scenario
   })
 }
 
+test "a table that's removed or made during the edit is left that way" with scenarios {
+  with_tool(() => {
+    is_made = each(true, false)
+    if is_made { scenarios.remove_file("part") }
+    process = start_editing("TYPES=edited")
+    if is_made { write_file("part", original) } else { scenarios.remove_file("part") }
+    theirs = read_file("part")
+    expect process.wait_for_exit(2m) == 1
+    expect read_file("part") == theirs
+    expect read_file("part.draft-1")
+      == "{edited}# NOT SAVED: someone else changed the table while it was open\n"
+  })
+}
+
 test "however two runs interleave, each edit is saved or kept" with scenarios {
   set_time_limit(120s)
   with_tool(() => {
@@ -287,6 +301,17 @@ test "if the disk fills up, the table is unchanged and the draft is printed" wit
   })
 }
 
+test "a draft that can't be written or printed goes to standard error" with scenarios {
+  with_tool(() => {
+    process = scenarios.start_command(command("LINGERS=1 TYPES=too_steep"), has_piped_output: true)
+    scenarios.wait(10s)
+    process.close_output()
+    scenarios.set_disk_fault(:full)
+    expect process.wait_for_exit(2m) == 1
+    expect process.stderr().contains("{too_steep}# NOT SAVED: {step_reason}\n")
+  })
+}
+
 test "whatever fails, the table is the old one or the new one" with scenarios {
   with_tool(() => {
     scenarios.check_all_or_nothing(command("TYPES=edited"), reads: [command("")], ignored_files: [
@@ -299,5 +324,22 @@ test "whatever fails, a rejected edit leaves the table alone" with scenarios {
   with_tool(() => {
     _ = simulate(() => run_command(command("TYPES=too_steep")))
     expect read_file("part") == original
+  })
+}
+
+test "whatever fails, a draft is whole, and one that's named outlasts a power cut" with scenarios {
+  with_tool(() => {
+    (name, typed) = each(("edited", edited), ("too_steep", too_steep))
+    result = simulate(() => run_command(command("TYPES={name}")))
+    if result.exit_code != 1 { return }
+    scenarios.power_loss()
+    on_disk = read_file("part.draft-1")
+    if result.stderr.contains("your draft is in") { expect on_disk is not none }
+
+    // Standard output and standard error may fail too, which leaves nowhere for a draft to go. The
+    // tests of a full disk show that each of them is tried.
+    if on_disk is none and result.stdout.is_empty() { return }
+    kept = on_disk else result.stdout
+    expect kept.starts_with("{typed}# NOT SAVED: ") and kept.lines().size == 3
   })
 }
