@@ -5,9 +5,22 @@ pub type Degrees = Decimal(4)
 pub type Celsius = Degrees where it >= -273.15
 
 // Returns a line's fields, which spaces or tabs separate. A # starts a comment.
-pub fn split(line: Str) -> List<Str> { line.cut('#').0.words().list() }
+pub fn split(line: Str) -> List<Str> {
+  claim result == line.bytes[..line.find_or_end('#')].word_list()
 
-pub fn read_celsius(word: Str) -> Celsius? { Celsius.of(try Degrees.read(word)) }
+  line.cut('#').0.words().list()
+}
+
+// The lines that have fields.
+pub spec fn entries(lines: [Str]) -> List<Str> { lines.filter(line => split(line).size > 0) }
+
+pub fn read_celsius(word: Str) -> Celsius? {
+  claim every temperature: Celsius {
+    (result == temperature) == (Degrees.read(word) == temperature)
+  }
+
+  Celsius.of(try Degrees.read(word))
+}
 
 pub const celsius_rule = "has to be in °C, with at most 4 decimal places, and not below -273.15"
 

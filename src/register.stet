@@ -59,9 +59,22 @@ pub fn Register.bits_text(self, code: Int) -> Text {
   "0b{@encode(code).to_radix(2, width: @width)}"
 }
 
+// Whether a word is this code in decimal, or in two's complement after 0b.
+pub spec fn spells_code(word: [u8], code: Int, width: Width) -> Bool {
+  digits = word.strip_prefix("0b") else return parsed_int(word) == code
+  digits.size == width
+    and fits_width(code, width)
+    and digits.parse_digits(2) == if code < 0 { code + (1 << width) } else { code }
+}
+
 // Reads a whole number, which may not fit, or 0b and every bit of the register. Fewer bits are
 // refused, since they leave the sign in doubt.
 pub fn Register.read_code(self, word: Str) -> Int? {
+  claim if result is some(code) { spells_code(word, code, @width) }
+  claim every code: Int {
+    if fits_width(code, @width) and spells_code(word, code, @width) { result == code }
+  }
+
   digits = word.strip_prefix("0b") else return word.to_int()
   bits = try digits.parse_digits(2)
   if digits.size != @width { return none }

@@ -1,6 +1,6 @@
 // A part's table, and the checks that its text has to pass.
-import ./fields { Celsius, celsius_text }
-import ./register { Register, fits_width }
+import ./fields { Celsius, Degrees, celsius_text }
+import ./register { Register, fits_width, spells_code }
 
 // Parts per billion. The lowest Int is left out, so that every error has a size.
 pub type Ppb = Int where it > Int.min_value()
@@ -18,6 +18,20 @@ pub spec fn keeps_the_rules(rows: [Row], register: Register) -> Bool {
 pub spec fn may_follow(before: Row, row: Row, register: Register) -> Bool {
   before.temperature < row.temperature
     and -register.max_step <= row.code - before.code <= register.max_step
+}
+
+spec fn spells_row(words: [Str], row: Row, register: Register) -> Bool {
+  words.size == 3
+    and Degrees.read(words[0]) == row.temperature
+    and spells_code(words[1], row.code, register.width)
+    and parsed_int(words[2]) == row.error
+}
+
+// Whether the lines that have fields are these rows, one for one and in order.
+spec fn spells_rows(lines: [Str], rows: [Row], register: Register) -> Bool {
+  entries = fields.entries(lines)
+  entries.size == rows.size
+    and every i in 0..rows.size { spells_row(fields.split(entries[i]), rows[i], register) }
 }
 
 pub type Fault =
@@ -38,10 +52,14 @@ pub data Rejected { problems: List<Problem> }
 pub fn read(text: Str, register: Register) -> Table fails Rejected {
   claim if succeeds { result.register == register }
 
+  // No line escapes the checks.
+  claim if succeeds { spells_rows(text.lines(), result.rows, register) }
+
   var rows = List<Row>(), problems = List<Problem>()
   var previous: Row? = none
   for index, line in text.lines() {
     invariant if problems.is_empty() { keeps_the_rules(rows, register) and previous == rows.last() }
+    invariant if problems.is_empty() { spells_rows(text.lines()[..index], rows, register) }
 
     // Bytes that aren't UTF-8 come back from the editor as U+FFFD. Saving that would quietly spoil
     // a comment.
@@ -65,6 +83,13 @@ pub fn read(text: Str, register: Register) -> Table fails Rejected {
 }
 
 fn read_row(words: [Str], register: Register) -> Row fails Fault {
+  claim if succeeds { spells_row(words, result, register) }
+  claim every row: Row {
+    if spells_row(words, row, register) and fits_width(row.code, register.width) {
+      succeeds and result == row
+    }
+  }
+
   [temperature, code, error] = words else fail Fault.wrong_field_count(words.size)
   Row {
     temperature: fields.read_celsius(temperature) else fail Fault.bad_temperature,
