@@ -34,6 +34,17 @@ spec fn spells_rows(lines: [Str], rows: [Row], register: Register) -> Bool {
     and every i in 0..rows.size { spells_row(fields.split(entries[i]), rows[i], register) }
 }
 
+spec fn is_undamaged(lines: [Str]) -> Bool {
+  every line in lines { not line.contains("\u{fffd}") }
+}
+
+spec fn is_good_table(lines: [Str], rows: [Row], register: Register) -> Bool {
+  rows.size > 0
+    and spells_rows(lines, rows, register)
+    and keeps_the_rules(rows, register)
+    and is_undamaged(lines)
+}
+
 pub type Fault =
   | not_utf8
   | wrong_field_count(Int)
@@ -52,14 +63,30 @@ pub data Rejected { problems: List<Problem> }
 pub fn read(text: Str, register: Register) -> Table fails Rejected {
   claim if succeeds { result.register == register }
 
-  // No line escapes the checks.
-  claim if succeeds { spells_rows(text.lines(), result.rows, register) }
+  // No line escapes the checks, every good table is accepted, and a rejection has a reason.
+  claim if succeeds { is_good_table(text.lines(), result.rows, register) }
+  claim every good: List<Row> {
+    if is_good_table(text.lines(), good, register) { succeeds }
+  }
+
+  claim if fails Rejected(rejected) { rejected.problems.size > 0 }
 
   var rows = List<Row>(), problems = List<Problem>()
   var previous: Row? = none
   for index, line in text.lines() {
     invariant if problems.is_empty() { keeps_the_rules(rows, register) and previous == rows.last() }
     invariant if problems.is_empty() { spells_rows(text.lines()[..index], rows, register) }
+    invariant if problems.is_empty() { is_undamaged(text.lines()[..index]) }
+    invariant every good: List<Row> {
+      if is_good_table(text.lines(), good, register) {
+        problems.is_empty() and rows.size <= good.size and rows == good[..rows.size]
+      }
+    }
+
+    prove fields.entries(text.lines())
+      == fields.entries(text.lines()[..index])
+        + fields.entries([line])
+        + fields.entries(text.lines()[index + 1..])
 
     // Bytes that aren't UTF-8 come back from the editor as U+FFFD. Saving that would quietly spoil
     // a comment.
