@@ -1,7 +1,7 @@
 // A day's recorded temperatures, and the worst drift among them.
 import time { TimeOfDay }
 import ./drift { Drift }
-import ./fields { Celsius }
+import ./fields { Celsius, Degrees }
 import ./trim_table { Table }
 
 pub data Reading { time: TimeOfDay, temperature: Celsius }
@@ -17,9 +17,35 @@ pub fn BadLog.reason(self) -> Text {
   }
 }
 
+spec fn spells_reading(words: [Str], reading: Reading) -> Bool {
+  words.size == 2
+    and TimeOfDay.parse(words[0]) == reading.time
+    and Degrees.read(words[1]) == reading.temperature
+}
+
+// Whether the lines that have fields are these readings, one for one and in order.
+spec fn spells_readings(lines: [Str], readings: [Reading]) -> Bool {
+  entries = fields.entries(lines)
+  entries.size == readings.size
+    and every i in 0..readings.size { spells_reading(fields.split(entries[i]), readings[i]) }
+}
+
 pub fn read(text: Str) -> List<Reading> fails BadLog {
+  // No reading is left out, since it might be the worst, and no good day is refused.
+  claim if succeeds { result.size > 0 and spells_readings(text.lines(), result) }
+  claim every good: List<Reading> {
+    if good.size > 0 and spells_readings(text.lines(), good) { succeeds }
+  }
+
   var readings = List<Reading>()
   for index, line in text.lines() {
+    invariant spells_readings(text.lines()[..index], readings)
+
+    prove fields.entries(text.lines())
+      == fields.entries(text.lines()[..index])
+        + fields.entries([line])
+        + fields.entries(text.lines()[index + 1..])
+
     words = fields.split(line)
     if words.is_empty() { continue }
     [time, temperature] = words else fail BadLog.wrong_fields(index + 1)

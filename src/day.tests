@@ -28,6 +28,17 @@ expect read(each("24:00 20", "12:60 20", "noon 20")) fails :bad_time(1)
 expect read("01:00 -300") fails :bad_temperature(1)
 expect read("# nothing yet\n") fails :empty
 
+test "a bad day's reason names its first bad line" {
+  (log, reason) = each(
+    ("# bench 2\n\n01:00\n02:00", "line 3: expected a time and a temperature, as in 14:30 41.5"),
+    ("01:00 20\n24:00 20\nx", "line 2: the time has to be HH:MM or HH:MM:SS, before 24:00"),
+    ("\n01:00 20,5\nx", "line 2: the temperature {fields.celsius_rule}"),
+    ("", "it has no readings"),
+  )
+
+  expect read(log) fails bad and bad.reason() == reason
+}
+
 // Finds the smallest size that isn't under the exact drift, by counting up to it.
 fn slow_drift(errors: [i8], degrees: Int) -> Int? {
   if degrees < 0 or degrees > 7 * (errors.size - 1) { return none }
