@@ -67,6 +67,16 @@ fn main() -> u8 {
     if not_saved.draft is :unwritten(text, _) { io.write_stdout(text.bytes) called }
   }
 
+  // The report is of the day on the command line, and of the rows that were just accepted.
+  claim after editing.edit_table(_, _, _, _) returned _ { report_day called }
+  claim every report_day(_, _) returned exit_code { result == exit_code }
+  claim before report_day(trims, day_path) {
+    (any editing.edit_table(_, _, _, _) returned accepted { accepted.trims == trims })
+      and any cli.read<Options>(_, _, _, _, _) returned options {
+        day_path == options.day_file.path()
+      }
+  }
+
   options = cli.read<Options>("trim") catch e { return cli.report(e) }
   path = options.table_file.path()
   folder: Path = "{options.table_file.setting().parent_folder()}"
@@ -84,6 +94,24 @@ fn main() -> u8 {
 }
 
 fn report_day(trims: Table, path: Path) -> u8 {
+  claim before report.of_day(reported, readings) {
+    reported == trims and any io.read_text(from, _) returned log {
+      from == path and any day.read(text) returned all { text == log and all == readings }
+    }
+  }
+
+  // It ends well only if a report that covers the whole day was printed.
+  claim result == 0 or result == 3
+  claim if result == 0 {
+    any report.of_day(_, _) returned findings {
+      findings.is_complete and io.printed() == findings.text.bytes
+    }
+  }
+
+  claim before io.write_stdout(printed) {
+    any report.of_day(_, _) returned findings { printed == findings.text.bytes }
+  }
+
   log = io.read_text(path) catch e { return stop(exit_no_full_report, e.unquoted()) }
   readings = day.read(log) catch e {
     return stop(exit_no_full_report, "{path.display()}: {e.reason()}")

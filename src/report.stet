@@ -1,5 +1,6 @@
 // Words a day's drift for the technician.
 import ./day { Reading, Worst }
+import ./drift
 import ./fields { celsius_text }
 import ./trim_table { Ppb, Row, Table }
 
@@ -7,6 +8,18 @@ import ./trim_table { Ppb, Row, Table }
 pub data Report { text: Text, is_complete: Bool }
 
 pub fn of_day(trims: Table, readings: [Reading]) -> Report {
+  claim result.is_complete
+    == every reading in readings { drift.covers(trims.rows, reading.temperature) }
+
+  // The report opens with the worst drift and its hour, and admits it if that's in doubt.
+  claim if day.worst(trims, readings) is some(worst) {
+    doubt = if result.is_complete { "" } else { "known " }
+    sign = if worst.drift.ppb > 0 { "+" } else { "" }
+    result.text.starts_with(
+      "worst {doubt}drift: {sign}{worst.drift.ppb} ppb in hour {worst.reading.time.hour} ("
+    )
+  }
+
   uncovered = day.uncovered(trims, readings)
   var text = ""
   if day.worst(trims, readings) is some(worst) {
