@@ -29,3 +29,12 @@ test "each draft gets a name of its own" with Fs, Disk, FileInfo, FileControl = 
   expect io.read_text("part.draft-1") == "first"
   expect io.read_text("part.draft-2") == "second"
 }
+
+test "a draft takes the first free name" with Fs, Disk, FileInfo, FileControl = FakeDisk.new() {
+  for number in 1..=120 {
+    expect keep("part", "{number}").display() == "./part.draft-{number}"
+  }
+
+  io.remove("part.draft-7")
+  expect keep("part", "again").display() == "./part.draft-7"
+}

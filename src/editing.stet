@@ -33,8 +33,9 @@ pub type Draft = kept(Path) | unwritten(Text, io.Error)
 // program is killed meanwhile. `resume` is a draft to open in place of the table's own text.
 pub fn edit_table(path: Path, folder: Path, resume: Path?, register: Register) -> Accepted
     fails NoEdit | NotSaved {
-  // The editor is opened once, on the very text of the draft or the table.
+  // The editor is opened once, in that folder, on the very text of the draft or the table.
   claim user.any_editor.calls.size <= 1
+  claim before user.any_editor(_, works_in, _) { works_in == folder }
   claim before user.any_editor(opened, _, _) {
     if resume is some(draft_path) {
       any io.read_text(from, _) returned text { from == draft_path and text == opened }

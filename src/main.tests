@@ -87,6 +87,22 @@ test "a rejected edit leaves the table alone, and is kept with its reasons" with
   })
 }
 
+test "every reason is shown, and is in the draft" with scenarios {
+  with_tool(() => {
+    var typed = "", shown = "", notes = ""
+    for line in 1..=50 {
+      reason = "line {line}: code 200 doesn't fit 8 bits, which hold -128 to 127\n"
+      typed.add("{line} 200 0\n")
+      shown.add("  {reason}")
+      notes.add("# NOT SAVED: {reason}")
+    }
+
+    write_file("typed", typed)
+    expect run_command(command("TYPES=typed")).stderr.contains("wasn't saved\n{shown}trim: ")
+    expect read_file("part.draft-1") == typed + notes
+  })
+}
+
 test "a draft can be resumed, rejected again, and mended" with scenarios {
   with_tool(() => {
     first_draft = "{too_steep}# NOT SAVED: {step_reason}\n"
@@ -292,11 +308,15 @@ test "however two runs interleave, each edit is saved or kept" with scenarios {
 
 test "if the disk fills up, the table is unchanged and the draft is printed" with scenarios {
   with_tool(() => {
-    (name, typed) = each(("edited", edited), ("too_steep", too_steep))
+    (name, typed, reason) = each(
+      ("edited", edited, "the table couldn't be written: part: the disk is full"),
+      ("too_steep", too_steep, step_reason),
+    )
+
     process = start_editing("TYPES={name}")
     scenarios.set_disk_fault(:full)
     expect process.wait_for_exit(2m) == 1
-    expect process.stdout().starts_with("{typed}# NOT SAVED: ")
+    expect process.stdout() == "{typed}# NOT SAVED: {reason}\n"
     expect read_file("part") == original
   })
 }
@@ -309,6 +329,16 @@ test "a draft that can't be written or printed goes to standard error" with scen
     scenarios.set_disk_fault(:full)
     expect process.wait_for_exit(2m) == 1
     expect process.stderr().contains("{too_steep}# NOT SAVED: {step_reason}\n")
+  })
+}
+
+test "a report that nobody gets isn't a success, and doesn't undo the save" with scenarios {
+  with_tool(() => {
+    process = scenarios.start_command(command("LINGERS=1 TYPES=edited"), has_piped_output: true)
+    process.close_output()
+    expect process.wait_for_exit(2m) == 3
+    expect process.stderr().contains("the report was lost")
+    expect read_file("part") == edited
   })
 }
 

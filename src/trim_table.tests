@@ -36,6 +36,11 @@ test "a step isn't measured across a row that can't be read" {
   expect reasons("0 0 0\n1 4 x\n2 8 0") == ["line 2: the error has to be a whole number of ppb"]
 }
 
+test "a CR alone doesn't end a line" {
+  expect reasons("0 0 0\r1 1 0")
+    == ["line 1: expected a temperature, a code and an error, but found 6 fields"]
+}
+
 test "a step doesn't wrap around the register" { expect reasons("0 127 0\n1 -128 0").size == 1 }
 
 test "the largest numbers are refused without a crash" {
