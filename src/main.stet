@@ -36,13 +36,16 @@ claim before Snapshot.replace_if_unchanged(_, _, saved, _) {
   }
 }
 
-// The table and the draft are those on the command line, and only `edit_table` replaces a file.
-claim before editing.edit_table(path, _, resume, _) {
+// The table, the draft and the register are those on the command line.
+claim before editing.edit_table(path, _, resume, register) {
   any cli.read<Options>(_, _, _, _, _) returned options {
-    path == options.table_file.path() and resume == options.resume?.path()
+    path == options.table_file.path()
+      and resume == options.resume?.path()
+      and register == Register { width: options.bits, max_step: options.max_step }
   }
 }
 
+// No other code can replace a table, and so get around the claims of these two.
 claim never uses Snapshot.replace_if_unchanged except [editing.save_or_keep]
 claim never uses editing.save_or_keep except [editing.edit_table]
 
