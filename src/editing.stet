@@ -118,6 +118,8 @@ spec fn has_draft(not_saved: NotSaved, typed: Str) -> Bool {
 
 fn save_or_keep(path: Path, original: Snapshot, typed: Str, register: Register) -> Accepted
     fails NotSaved {
+  claim never panics except [draft.keep]  // Its count of drafts has no limit.
+
   // A rejected edit never reaches the table.
   claim if trim_table.read failed _ { Snapshot.replace_if_unchanged never called }
 

@@ -1,4 +1,8 @@
 // trim TABLE DAY --bits N --max-step N [--resume DRAFT]
+
+// A panic after the editor has closed would lose the edit.
+must only panic explicitly
+
 import cli
 import exec
 import file_changes { Snapshot }

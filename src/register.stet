@@ -59,6 +59,13 @@ pub fn Register.bits_text(self, code: Int) -> Text {
   "0b{@encode(code).to_radix(2, width: @width)}"
 }
 
+proof fn binary_digits_fit(digits: [u8]) {
+  require digits.size <= 32, every digit in digits { digit_of(digit) < 2 }
+  claim value_of_digits(digits, 2) < (1 << digits.size)
+
+  if digits.size > 0 { binary_digits_fit(digits[..digits.size - 1]) }
+}
+
 // Whether a word is this code in decimal, or in two's complement after 0b.
 pub spec fn spells_code(word: [u8], code: Int, width: Width) -> Bool {
   digits = word.strip_prefix("0b") else return parsed_int(word) == code
@@ -78,5 +85,6 @@ pub fn Register.read_code(self, word: Str) -> Int? {
   digits = word.strip_prefix("0b") else return word.to_int()
   bits = try digits.parse_digits(2)
   if digits.size != @width { return none }
+  proof binary_digits_fit(digits)
   @decode(bits)
 }
