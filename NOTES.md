@@ -26,6 +26,7 @@
   wrap around the register.
 - A table needs at least one row, and no two rows may share a temperature. A temperature can't be
   below absolute zero.
+- A line ends at LF or CR LF. A CR alone counts as a space, and doesn't end a comment.
 - A table is saved exactly as typed, comments and all. One that wasn't changed is checked, but isn't
   written.
 - The worst drift is the one furthest from zero, fast or slow. Only recorded temperatures count, and
@@ -33,11 +34,13 @@
 - A day with a bad line, or with no readings, gets no report. The first bad line is named.
 - Each draft takes the first free name of TABLE.draft-1, TABLE.draft-2 and so on. The program never
   changes or removes one, even after it has been resumed and saved.
-- A resumed draft replaces the table, even if the table has changed since the draft was made. The
-  `# NOT SAVED:` lines that it was opened with are dropped, unless they were edited.
+- A resumed draft replaces the table, even if the table has changed since the draft was made.
+  The `# NOT SAVED:` lines that it was opened with are dropped, unless they were edited in that
+  visit. That goes for any line that starts that way, even one of the technician's own.
 - If someone else changes the table while the editor is open, theirs stays, and the edit becomes a
-  draft.
-- If a draft can't be written, it's printed on standard output.
+  draft. If nothing was edited, there's no draft, and the report is of the rows that were opened.
+- If a draft can't be written, it's printed on standard output. If that fails too, it goes to
+  standard error, with its control characters escaped.
 - If the editor exits with an error, or the program is killed while it's open, nothing is saved. What
   the editor wrote stays in its own file in the table's folder, which `--resume` can open.
 - A table that isn't UTF-8 isn't opened. An edit that isn't is rejected, and its draft has U+FFFD in
