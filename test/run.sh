@@ -66,3 +66,12 @@ edit 1 true new seconds --resume new.draft-1
 cmp new.draft-1 new.draft-2
 [ "$(grep -c '^# NOT SAVED' new.draft-1)" = 200001 ]
 cmp large new
+
+# The program is told to stop just after the editor has closed, and its file is gone. Nobody writes
+# the day, so a run that has saved the table is still there when the signal comes.
+mkdir stopped
+cp original stopped/part
+mkfifo endless_day
+printf 'cp large "$1"\n(while [ -e "$1" ]; do :; done; kill -TERM $PPID) &\n' > interrupt
+edit 143 'sh interrupt' stopped/part endless_day
+cmp -s large stopped/part || grep -v '^# NOT SAVED' stopped/part.draft-1 | cmp large -
