@@ -1,6 +1,7 @@
 // These tests run the real main on a simulated machine.
 import sim
 import tasks
+import unix
 import server/scenarios { CommandResult, read_file, run_command, write_file }
 
 const original = "# part 7\r\n0 -3 -200\r\n40  0  200"
@@ -302,6 +303,44 @@ test "however two runs interleave, each edit is saved or kept" with scenarios {
       (0, _) => expect read_file("part") == first
       (_, 0) => expect read_file("part") == second
       else => expect first == too_steep and read_file("part") == original
+    }
+  })
+}
+
+// Whether the table, a draft or the editor's own file begins with this text.
+fn is_on_disk(typed: Str) -> Bool {
+  var is_found = false
+  scenarios.main_host().edit_disk(disk => {
+    is_found = disk.files.any((name, bytes) => {
+      (name.contains("part") or name.ends_with(".trim"))
+        and not name.ends_with("~")
+        and bytes.starts_with(typed)
+    })
+  })
+
+  is_found
+}
+
+test "whenever it's told to stop, what the editor wrote can still be found" with scenarios {
+  set_time_limit(120s)
+  with_tool(() => {
+    (name, typed) = each(("edited", edited), ("too_steep", too_steep))
+    signal = each(unix.SignalKind.int, :term, :hup, :quit)
+    operation = each(1..=90)
+    process = start_editing("TYPES={name}")
+    (exit_code, signaled) = sim.pause_at_file_operation(
+      operation,
+      5s,
+      () => process.wait_for_exit(5m),
+      _ => process.signal(signal),
+    )
+
+    if operation == 90 { expect signaled is none }  // So no operation was left out.
+    expect exit_code is not none
+    expect is_on_disk(typed)
+    if typed == too_steep { expect read_file("part") == original }
+    if process.stderr().contains("wasn't saved") and not process.stderr().contains("may hold") {
+      expect read_file("part") == original
     }
   })
 }
