@@ -41,7 +41,10 @@
   draft. If nothing was edited, there's no draft, and the report is of the rows that were opened.
 - If a draft can't be written, it's printed on standard output. If that fails too, it goes to
   standard error, with its control characters escaped.
-- If the editor exits with an error, or the program is killed while it's open, nothing is saved. What
-  the editor wrote stays in its own file in the table's folder, which `--resume` can open.
+- If the editor exits with an error, or the program is stopped or killed while it's open, nothing is
+  saved. What the editor wrote stays in its own file in the table's folder, which `--resume` can open.
+- A save waits for any other run that's saving the same table. Ctrl-C, a closed terminal or a plain
+  `kill` turns an edit that hasn't been saved yet into a draft, and then ends the program by that
+  signal. A second Ctrl-C ends it at once, and it gets a minute at most.
 - A table that isn't UTF-8 isn't opened. An edit that isn't is rejected, and its draft has U+FFFD in
   place of the bad bytes.

@@ -2,6 +2,7 @@
 import exec
 import file_changes { Snapshot }
 import io
+import tasks
 import user
 import ./draft
 import ./register { Register }
@@ -177,6 +178,7 @@ fn save_or_keep(path: Path, original: Snapshot, typed: Str, register: Register) 
 fn why_unwritten(failure: io.Error) -> Text {
   match failure.reason {
     :changed => "someone else changed the table while it was open"
+    :canceled => "the program was told to stop before it had saved the table"
     :other => "the disk failed, so the table may hold the old rows or these: {failure.unquoted()}"
     else => "the table couldn't be written: {failure.unquoted()}"
   }
@@ -184,6 +186,9 @@ fn why_unwritten(failure: io.Error) -> Text {
 
 fn keep_draft(path: Path, typed: Str, take reasons: List<Text>) -> NotSaved {
   text = draft.with_reasons(typed, reasons)
-  kept = draft.keep(path, text) catch e { return NotSaved { reasons, draft: :unwritten(text, e) } }
+  kept = tasks.uncanceled(forever, () => draft.keep(path, text)) catch e {
+    return NotSaved { reasons, draft: :unwritten(text, e) }
+  }
+
   NotSaved { reasons, draft: :kept(kept) }
 }

@@ -7,6 +7,8 @@ import cli
 import exec
 import file_changes { Snapshot }
 import io
+import sockets
+import tasks
 import user
 import ./day
 import ./editing { NoEdit, NotSaved }
@@ -65,7 +67,21 @@ const exit_not_saved: u8 = 1
 const exit_no_edit: u8 = 2
 const exit_no_full_report: u8 = 3
 
+// How long a run that's been told to stop may take to keep its draft.
+const grace = 1m
+
+// Once the editor has closed, the only copy of the edit is in memory. So a signal cancels the work,
+// which then keeps a draft, and doesn't end the program until that's done.
 fn main() -> u8 {
+  claim run.calls.size == 1
+  claim every run() returned exit_code { result == exit_code }
+
+  (exit_code, received) = sockets.until_signal([:int, :term, :hup, :quit], grace, () => run())
+  if received is some(signal) { Signals.exit_with_signal(signal) }
+  exit_code
+}
+
+fn run() -> u8 {
   claim editing.edit_table.calls.size <= 1
   claim (result == 1) == editing.edit_table failed NotSaved(_)
 
@@ -139,7 +155,7 @@ fn report_not_saved(path: Path, not_saved: NotSaved) -> u8 {
     :kept(kept) => say(where_draft_is(kept))
     :unwritten(text, failure) => {
       say("your draft couldn't be kept, so it's printed instead: {failure.unquoted()}")
-      io.write_stdout(text) catch _ { io.print_error(text) }
+      tasks.uncanceled(forever, () => io.write_stdout(text)) catch _ { io.print_error(text) }
     }
   }
 

@@ -345,6 +345,35 @@ test "whenever it's told to stop, what the editor wrote can still be found" with
   })
 }
 
+test "a run that's told to stop closes the editor, and names its file" with scenarios {
+  with_tool(() => {
+    process = start_editing("TYPES=edited")
+    process.signal(:term)
+    expect process.wait_for_exit(10s) == 143
+    message = "trim: the editor was stopped, so nothing was saved\ntrim: your draft is in "
+    left = process.stderr().strip_prefix(message) else panic("{process.stderr()}")
+    expect read_file(left.cut(',').0) == edited
+    expect read_file("part") == original
+  })
+}
+
+test "a run that's told to stop still prints a draft that it can't write" with scenarios {
+  with_tool(() => {
+    process = start_editing("TYPES=too_steep")
+
+    // An early signal leaves the edit in the editor's file, and nothing is written.
+    scenarios.set_disk_fault(:full, optional: true)
+    _ = sim.pause_at_file_operation(
+      each(1..=12),
+      5s,
+      () => process.wait_for_exit(5m),
+      _ => process.signal(:term),
+    )
+
+    expect is_on_disk(too_steep) or process.stdout() == "{too_steep}# NOT SAVED: {step_reason}\n"
+  })
+}
+
 test "if the disk fills up, the table is unchanged and the draft is printed" with scenarios {
   with_tool(() => {
     (name, typed, reason) = each(
