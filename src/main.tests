@@ -182,6 +182,18 @@ test "a comment that wasn't saved as UTF-8 is rejected, and not quietly changed"
   })
 }
 
+test "a row or a reading after a comment and a lone CR isn't skipped" with scenarios {
+  with_tool(() => {
+    write_file("typed", "0 0 0\n40 0 1  # warm\r50 999 0\n")
+    expect run_command(command("TYPES=typed")).exit_code == 1
+    expect read_file("part") == original
+
+    write_file("day", "05:30 20  # door open\r14:00 40\r")
+    result = run_command(command(""))
+    expect (result.exit_code, result.stdout) == (3, "")
+  })
+}
+
 test "a new table is made only if rows are typed" with scenarios {
   with_tool(() => {
     expect run_command(command("", "new day"))
