@@ -1,3 +1,4 @@
+import ./line_ends { ShownLine }
 import ./register { Register }
 
 fn table_of(text: Str) -> Table { trim_table.read(text, Register { width: 8, max_step: 4 }) }
@@ -65,4 +66,19 @@ test "matches a slow model" (errors: [i8; 4], log: List<(time.Hour, FewDegrees)>
   found = worst(table_of(rows), read(text))
   expect found.map(each => (each.drift.ppb, each.reading.time.hour)) == expected.first()
   expect uncovered(table_of(rows), read(text)).size == log.size - known.size
+}
+
+test "however its lines end, no reading of an accepted day is skipped" (lines: List<ShownLine>) {
+  var text = "", shown = List<Celsius>()
+  for index, line in lines {
+    text.add(line.text("12:00 {index}"))
+    if line.has_fields { shown.push(Celsius(index)) }
+  }
+
+  readings = read(text) catch _ {
+    expect shown.is_empty() or not lines.all(line => line.has_usual_end())
+    return
+  }
+
+  expect readings.map(reading => reading.temperature) == shown
 }

@@ -1,3 +1,5 @@
+import ./line_ends { ShownLine }
+
 const byte = Register { width: 8, max_step: 4 }
 
 fn reasons(text: Str, register: Register = byte) -> List<Text> {
@@ -74,4 +76,19 @@ test "exactly the rows that break a rule are rejected" (steps: List<(Warming, Sm
 
   expect bad_lines.is_empty()
   expect accepted.rows == typed
+}
+
+test "however its lines end, no row of an accepted table is skipped" (lines: List<ShownLine>) {
+  var text = "", shown = List<Celsius>()
+  for index, line in lines {
+    text.add(line.text("{index} 0 0"))
+    if line.has_fields { shown.push(Celsius(index)) }
+  }
+
+  accepted = read(text, byte) catch _ {
+    expect shown.is_empty() or not lines.all(line => line.has_usual_end())
+    return
+  }
+
+  expect accepted.rows.map(row => row.temperature) == shown
 }
