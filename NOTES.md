@@ -26,7 +26,8 @@
   wrap around the register.
 - A table needs at least one row, and no two rows may share a temperature. A temperature can't be
   below absolute zero.
-- A line ends at LF or CR LF. A CR alone counts as a space, and doesn't end a comment.
+- A line ends at LF or CR LF. One with any other line break inside it, such as a CR alone or U+2028,
+  is refused, in the table and in the day, since an editor may show it as two lines.
 - A table is saved exactly as typed, comments and all. One that wasn't changed is checked, but isn't
   written.
 - The worst drift is the one furthest from zero, fast or slow. Only recorded temperatures count, and

@@ -6,10 +6,16 @@ import ./trim_table { Table }
 
 pub data Reading { time: TimeOfDay, temperature: Celsius }
 
-pub type BadLog = wrong_fields(line: Int) | bad_time(line: Int) | bad_temperature(line: Int) | empty
+pub type BadLog =
+  | stray_break(line: Int)
+  | wrong_fields(line: Int)
+  | bad_time(line: Int)
+  | bad_temperature(line: Int)
+  | empty
 
 pub fn BadLog.reason(self) -> Text {
   match self {
+    :stray_break(line) => "line {line}: {fields.line_rule}"
     :wrong_fields(line) => "line {line}: expected a time and a temperature, as in 14:30 41.5"
     :bad_time(line) => "line {line}: the time has to be HH:MM or HH:MM:SS, before 24:00"
     :bad_temperature(line) => "line {line}: the temperature {fields.celsius_rule}"
@@ -23,11 +29,13 @@ spec fn spells_reading(words: [Str], reading: Reading) -> Bool {
     and Degrees.read(words[1]) == reading.temperature
 }
 
-// Whether the lines that have fields are these readings, one for one and in order.
+// Whether the lines that have fields are these readings, one for one and in order, and no line may
+// hide another.
 spec fn spells_readings(lines: [Str], readings: [Reading]) -> Bool {
   entries = fields.entries(lines)
   entries.size == readings.size
-    and every i in 0..readings.size { spells_reading(fields.split(entries[i]), readings[i]) }
+    and (every i in 0..readings.size { spells_reading(fields.split(entries[i]), readings[i]) })
+    and every line in lines { not fields.has_stray_break(line) }
 }
 
 pub fn read(text: Str) -> List<Reading> fails BadLog {
@@ -46,6 +54,7 @@ pub fn read(text: Str) -> List<Reading> fails BadLog {
         + fields.entries([line])
         + fields.entries(text.lines()[index + 1..])
 
+    if fields.has_stray_break(line) { fail BadLog.stray_break(index + 1) }
     words = fields.split(line)
     if words.is_empty() { continue }
     [time, temperature] = words else fail BadLog.wrong_fields(index + 1)

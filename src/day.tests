@@ -34,6 +34,7 @@ test "a bad day's reason names its first bad line" {
     ("# bench 2\n\n01:00\n02:00", "line 3: expected a time and a temperature, as in 14:30 41.5"),
     ("01:00 20\n24:00 20\nx", "line 2: the time has to be HH:MM or HH:MM:SS, before 24:00"),
     ("\n01:00 20,5\nx", "line 2: the temperature {fields.celsius_rule}"),
+    ("01:00 20\n# door open\r02:00 30\nx", "line 2: {fields.line_rule}"),
     ("", "it has no readings"),
   )
 

@@ -11,6 +11,16 @@ pub fn split(line: Str) -> List<Str> {
   line.cut('#').0.words().list()
 }
 
+// The line breaks that an editor may show, but that don't end a line here.
+const other_breaks: List<Text> = ["\r", "\u{b}", "\u{c}", "\u{85}", "\u{2028}", "\u{2029}"]
+
+// Whether a line may look like several. One that does is refused, since what looks like the next
+// row could be part of a comment.
+pub fn has_stray_break(line: Str) -> Bool { other_breaks.any(other => line.trim().contains(other)) }
+
+pub const line_rule =
+  "it has another kind of line break in it, but a line has to end in LF or CR LF"
+
 // The lines that have fields.
 pub spec fn entries(lines: [Str]) -> List<Str> { lines.filter(line => split(line).size > 0) }
 
@@ -30,6 +40,7 @@ pub fn celsius_text(temperature: Celsius) -> Text {
 
 expect split(" 25\t-3  40 # cold # soak") == ["25", "-3", "40"]
 expect split("# 25 -3 40").is_empty()
+expect not has_stray_break(each("0 0 0 # cold\r", "\r0 0 0", "\u{c}"))
 expect read_celsius("-273.15") == -273.15
 expect read_celsius(each("-273.1501", "25.00001", "25,5", "warm")) is none
 expect celsius_text(25.0625) == "25.0625 °C"

@@ -35,7 +35,9 @@ spec fn spells_rows(lines: [Str], rows: [Row], register: Register) -> Bool {
 }
 
 spec fn is_undamaged(lines: [Str]) -> Bool {
-  every line in lines { not line.contains("\u{fffd}") }
+  every line in lines {
+    not line.contains("\u{fffd}") and not fields.has_stray_break(line)
+  }
 }
 
 spec fn is_good_table(lines: [Str], rows: [Row], register: Register) -> Bool {
@@ -47,6 +49,7 @@ spec fn is_good_table(lines: [Str], rows: [Row], register: Register) -> Bool {
 
 pub type Fault =
   | not_utf8
+  | stray_break
   | wrong_field_count(Int)
   | bad_temperature
   | bad_code
@@ -91,6 +94,12 @@ pub fn read(text: Str, register: Register) -> Table fails Rejected {
     // Bytes that aren't UTF-8 come back from the editor as U+FFFD. Saving that would quietly spoil
     // a comment.
     if line.contains("\u{fffd}") { problems.push(:on_line(index + 1, :not_utf8)) }
+    if fields.has_stray_break(line) {
+      problems.push(:on_line(index + 1, :stray_break))
+      previous = none  // It may hold any number of rows.
+      continue
+    }
+
     words = fields.split(line)
     if words.is_empty() { continue }
     row = read_row(words, register) catch fault {
@@ -159,6 +168,7 @@ pub fn Problem.reason(self, register: Register) -> Text {
 fn Fault.reason(self, register: Register) -> Text {
   match self {
     :not_utf8 => "a character was damaged, since the editor didn't save it as UTF-8"
+    :stray_break => fields.line_rule
     :wrong_field_count(count) =>
       "expected a temperature, a code and an error, but found {count.with_noun("field", "fields")}"
     :bad_temperature => "the temperature {fields.celsius_rule}"

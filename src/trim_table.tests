@@ -39,8 +39,8 @@ test "a step isn't measured across a row that can't be read" {
 }
 
 test "a CR alone doesn't end a line" {
-  expect reasons("0 0 0\r1 1 0")
-    == ["line 1: expected a temperature, a code and an error, but found 6 fields"]
+  expect reasons(each("0 0 0\r1 1 0", "0 0 0 # cold\r1 4 0\n2 8 0"))
+    == ["line 1: it has another kind of line break in it, but a line has to end in LF or CR LF"]
 }
 
 test "a step doesn't wrap around the register" { expect reasons("0 127 0\n1 -128 0").size == 1 }
