@@ -129,6 +129,21 @@ test "a draft can be resumed, rejected again, and mended" with scenarios {
   })
 }
 
+test "a reason that the technician has made their own outlasts another rejection" with scenarios {
+  with_tool(() => {
+    note = "# NOT SAVED: {step_reason}, so Ann will measure it again\n"
+    expect run_command(command("TYPES=too_steep")).exit_code == 1
+
+    write_file("typed", "{too_steep}{note}")
+    expect run_command(command("TYPES=typed", "part day --resume part.draft-1")).exit_code == 1
+
+    second_draft = read_file("part.draft-2") else panic("there's no second draft")
+    write_file("typed", second_draft.replace(too_steep, edited))
+    expect run_command(command("TYPES=typed", "part day --resume part.draft-2")).exit_code == 0
+    expect read_file("part") is some(saved) and saved.trim_end() == "{edited}{note}".trim_end()
+  })
+}
+
 // What a tidy-minded change might smooth over: a byte-order mark, tabs, both line endings, blank
 // lines, spare spaces, control characters, an accent in two forms, and no last newline.
 const untidy =
