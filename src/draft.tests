@@ -38,3 +38,24 @@ test "a draft takes the first free name" with Fs, Disk, FileInfo, FileControl = 
   io.remove("part.draft-7")
   expect keep("part", "again").display() == "./part.draft-7"
 }
+
+data TypedLine { is_marked: Bool, is_blank: Bool, is_cr_lf: Bool }
+
+// Whatever it looks like, a line that was typed is no reason.
+test "resuming keeps every line that was typed, and no reason" (lines: List<TypedLine>) {
+  var typed = each("", "\u{feff}")
+  for index, line in lines {
+    if line.is_marked { typed.add(reason_mark) }
+    if not line.is_blank { typed.add("note {index}") }
+    typed.add(if line.is_cr_lf { "\r\n" } else { "\n" })
+  }
+
+  if each(false, true) { typed = copy typed.trim_suffix("\n") }
+  var resumed = copy typed
+  for round in 1..=3 {
+    opened = with_reasons(resumed, ["a {round}", "b"])
+    resumed = without_old_reasons(opened, opened)
+    expect resumed.starts_with(typed)
+    expect resumed.strip_prefix(typed) is some("" | "\n" | "\n\n")
+  }
+}
