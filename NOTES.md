@@ -36,8 +36,10 @@
 - Each draft takes the first free name of TABLE.draft-1, TABLE.draft-2 and so on. The program never
   changes or removes one, even after it has been resumed and saved.
 - A resumed draft replaces the table, even if the table has changed since the draft was made.
-  The `# NOT SAVED:` lines that it was opened with are dropped, unless they were edited in that
-  visit. That goes for any line that starts that way, even one of the technician's own.
+- A draft's reasons are the `# NOT SAVED:` lines at its very end. If the last line that was typed
+  starts that way too, a blank line is put after it, and stays. Resuming drops the reasons, and any
+  exact copy of one, unless they were edited in that visit. So a reason that's edited in the draft's
+  own file, outside the program, is still dropped.
 - If someone else changes the table while the editor is open, theirs stays, and the edit becomes a
   draft. If nothing was edited, there's no draft, and the report is of the rows that were opened.
 - If a draft can't be written, it's printed on standard output. If that fails too, it goes to

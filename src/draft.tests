@@ -2,6 +2,7 @@ import system { FakeDisk }
 
 expect with_reasons(each("0 9\n", "0 9"), ["a", "b"]) == "0 9\n# NOT SAVED: a\n# NOT SAVED: b\n"
 expect with_reasons("", ["a"]) == "# NOT SAVED: a\n"
+expect with_reasons("# NOT SAVED: mine", ["a"]) == "# NOT SAVED: mine\n\n# NOT SAVED: a\n"
 
 test "only the reasons that a draft was opened with are removed" {
   opened = "0 9\n# NOT SAVED: a\n# NOT SAVED: b\n"
