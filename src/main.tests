@@ -286,6 +286,19 @@ test "of two technicians editing at once, the slower gets a draft" with scenario
   })
 }
 
+test "a table that's changed while it's open isn't reported as unchanged" with scenarios {
+  with_tool(() => {
+    process = start_editing("")
+    is_removed = each(false, true)
+    if is_removed { scenarios.remove_file("part") } else { write_file("part", too_steep) }
+    theirs = read_file("part")
+    expect (process.wait_for_exit(2m), process.stdout()) == (some(1), "")
+    expect read_file("part") == theirs
+    expect read_file("part.draft-1")
+      == "{original}\n# NOT SAVED: someone else changed the table while it was open\n"
+  })
+}
+
 test "a table that's removed or made during the edit is left that way" with scenarios {
   with_tool(() => {
     is_made = each(true, false)
