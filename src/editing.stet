@@ -124,9 +124,10 @@ fn save_or_keep(path: Path, original: Snapshot, typed: Str, register: Register) 
   // A rejected edit never reaches the table.
   claim if trim_table.read failed _ { Snapshot.replace_if_unchanged never called }
 
-  // What was typed is in the table, or else is passed on whole as a draft.
+  // What was typed is in the table, now that the editor has closed, or else is passed on whole as
+  // a draft.
   claim if succeeds {
-    (original.bytes is some(bytes) and bytes == typed.bytes)
+    (any io.read(from, _) returned bytes { from == path and bytes == typed.bytes })
       or any Snapshot.replace_if_unchanged(_, saved_path, saved, _) returned _ {
         saved_path == path and saved == typed.bytes
       }
