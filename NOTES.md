@@ -41,7 +41,7 @@
   exact copy of one, unless they were edited in that visit. So a reason that's edited in the draft's
   own file, outside the program, is still dropped.
 - If someone else changes the table while the editor is open, theirs stays, and the edit becomes a
-  draft. If nothing was edited, there's no draft, and the report is of the rows that were opened.
+  draft. That's so even if nothing was edited, and then there's no report either.
 - If a draft can't be written, it's printed on standard output. If that fails too, it goes to
   standard error, with its control characters escaped.
 - If the editor exits with an error, or the program is stopped or killed while it's open, nothing is

@@ -149,9 +149,11 @@ fn save_or_keep(path: Path, original: Snapshot, typed: Str, register: Register) 
       }
   }
 
-  // An edit is only refused for its problems, all of which are given, or if the write failed.
+  // An edit is only refused for its problems, all of which are given, if the write failed, or if
+  // the table no longer has the text that needed no write.
   claim if fails NotSaved(not_saved) {
     Snapshot.replace_if_unchanged failed _
+      or (original.bytes == typed.bytes and confirm_unchanged failed _)
       or any trim_table.read(text, checked_for) failed rejected {
         text == typed
           and checked_for == register
@@ -166,6 +168,7 @@ fn save_or_keep(path: Path, original: Snapshot, typed: Str, register: Register) 
   }
 
   if original.bytes is some(bytes) and bytes == typed.bytes {
+    confirm_unchanged(path, bytes) catch e { fail keep_draft(path, typed, [why_unwritten(e)]) }
     return Accepted { trims, is_changed: false }
   }
 
@@ -174,6 +177,14 @@ fn save_or_keep(path: Path, original: Snapshot, typed: Str, register: Register) 
   }
 
   Accepted { trims, is_changed: true }
+}
+
+// Fails as `replace_if_unchanged` would, but writes nothing.
+fn confirm_unchanged(path: Path, original: [u8]) fails io.Error {
+  claim succeeds == any io.read(from, _) returned bytes { from == path and bytes == original }
+
+  now = io.read(path) catch io.Error { reason: :missing, .. } { fail io.error(path, :changed) }
+  if now != original { fail io.error(path, :changed) }
 }
 
 fn why_unwritten(failure: io.Error) -> Text {
