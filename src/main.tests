@@ -234,6 +234,24 @@ test "an editor that fails saves nothing, and what it wrote is kept" with scenar
   })
 }
 
+test "a failed editor's file can be resumed, even if it isn't UTF-8" with scenarios {
+  with_tool(() => {
+    latin1 = concat(["# at 25 ", [0xb0], "C\n", edited])
+    write_file("latin1", latin1)
+    said = run_command(command("QUITS=1 TYPES=latin1")).stderr
+    (_, some(rest)) = said.cut_text("your draft is in ") else panic("{said}")
+    left = rest.cut(',').0
+
+    unmended = run_command(command("", "part day --resume {left}"))
+    expect unmended.exit_code == 1 and unmended.stderr.contains("line 1: a character was damaged")
+    expect read_file("opened") == "# at 25 \u{fffd}C\n{edited}"
+    expect read_file("part") == original
+
+    expect run_command(command("TYPES=edited", "part day --resume {left}")).exit_code == 0
+    expect scenarios.read_file_bytes(left) == latin1
+  })
+}
+
 test "the editor isn't opened if the run can't work" with scenarios {
   with_tool(() => {
     write_file("binary", [0xff, 0xfe])
