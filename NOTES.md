@@ -50,4 +50,4 @@
   `kill` turns an edit that hasn't been saved yet into a draft, and then ends the program by that
   signal. A second Ctrl-C ends it at once, and it gets a minute at most.
 - A table that isn't UTF-8 isn't opened. An edit that isn't is rejected, and its draft has U+FFFD in
-  place of the bad bytes.
+  place of the bad bytes. A failed editor's file keeps its bytes, and is resumed with U+FFFD for them.

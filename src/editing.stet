@@ -39,7 +39,7 @@ pub fn edit_table(path: Path, folder: Path, resume: Path?, register: Register) -
   claim before user.any_editor(_, works_in, _) { works_in == folder }
   claim before user.any_editor(opened, _, _) {
     if resume is some(draft_path) {
-      any io.read_text(from, _) returned text { from == draft_path and text == opened }
+      any io.read(from, _) returned bytes { from == draft_path and bytes.utf8_lossy() == opened }
     } else {
       any file_changes.snapshot(from, _) returned seen {
         from == path and opened.bytes == (seen.bytes else new_table.bytes)
@@ -86,7 +86,8 @@ pub fn edit_table(path: Path, folder: Path, resume: Path?, register: Register) -
 }
 
 fn edit_draft(draft_path: Path, folder: Path) -> Text fails NoEdit {
-  opened = io.read_text(draft_path) catch e { fail NoEdit.file(e) }
+  // A failed editor's file may not be UTF-8. The checks reject each U+FFFD until it's mended.
+  opened = io.read(draft_path).utf8_lossy() catch e { fail NoEdit.file(e) }
   draft.without_old_reasons(run_editor(opened, folder), opened)
 }
 
