@@ -11,6 +11,7 @@ import sockets
 import tasks
 import user
 import ./day
+import ./draft
 import ./editing { NoEdit, NotSaved }
 import ./register { Register, Step, Width }
 import ./report
@@ -55,6 +56,10 @@ claim before editing.edit_table(path, _, resume, register) {
 claim never uses Snapshot.replace_if_unchanged except [editing.save_or_keep]
 claim never uses editing.save_or_keep except [editing.edit_table]
 
+// Nor can unchecked text start a new table, or reach one by way of another program.
+claim never uses io.save_new except [draft.keep]
+claim never uses programs except [user.any_editor]
+
 // Nothing else replaces or removes a file, apart from the editor's own temporary one.
 claim never uses files except [
   files.read,
@@ -83,6 +88,7 @@ fn main() -> u8 {
 
 fn run() -> u8 {
   claim editing.edit_table.calls.size <= 1
+  claim after cli.read<Options>(_, _, _, _, _) returned _ { editing.edit_table called }
   claim (result == 1) == editing.edit_table failed NotSaved(_)
 
   // A draft that couldn't be written is printed, since that's its only copy.
