@@ -62,6 +62,25 @@ test "a good edit is saved as typed, and the day is reported" with scenarios {
   })
 }
 
+const sample_table: [u8] = embed "../samples/part.trim"
+const sample_day: [u8] = embed "../samples/day.log"
+
+test "the samples give the report that README shows" with scenarios {
+  with_tool(() => {
+    write_file("part", sample_table)
+    write_file("day", sample_day)
+    expect run_command(command("")) == CommandResult {
+      stdout: """
+        worst drift: -196 ppb in hour 14 (14:30:00, 41.5 °C)
+          between 40 °C: code -2 (0b11111110), -260 ppb
+              and 55 °C: code -6 (0b11111010), +380 ppb
+
+        """,
+      stderr: "trim: part: unchanged, 6 rows\n",
+    }
+  })
+}
+
 test "a table that's left alone is still checked and reported" with scenarios {
   with_tool(() => {
     result = run_command(command(""))
