@@ -54,14 +54,28 @@ type Warming = Int where -1 <= it <= 9
 type SmallCode = Int where -5 <= it <= 4
 
 test "exactly the rows that break a rule are rejected" (steps: List<(Warming, SmallCode, i16)>) {
+  expect_the_models_verdict(steps)
+}
+
+test "a table that cools to below absolute zero, and warms again, is rejected" {
+  expect_the_models_verdict(List.filled(275, (-1, 0, 0)) + [(9, 4, 0), (9, -4, 0)])
+}
+
+fn expect_the_models_verdict(steps: [(Warming, SmallCode, i16)]) {
   var text = "", temperature = 0, bad_lines = List<Int>(), typed = List<Row>()
   for index, (warming, code, error) in steps {
     temperature += warming
     text.add("{temperature} {code} {error}\n")
+    if temperature < -273 {
+      bad_lines.push(index + 1)
+      continue
+    }
+
     typed.push(Row { temperature: Celsius(temperature), code, error })
+    has_neighbor = index > 0 and temperature - warming >= -273
     if code < -4 or code > 3 { bad_lines.push(index + 1) }
-    if index > 0 and warming <= 0 { bad_lines.push(index + 1) }
-    if index > 0 and (code - steps[index - 1].1).abs() > 5 { bad_lines.push(index + 1) }
+    if has_neighbor and warming <= 0 { bad_lines.push(index + 1) }
+    if has_neighbor and (code - steps[index - 1].1).abs() > 5 { bad_lines.push(index + 1) }
   }
 
   accepted = read(text, Register { width: 3, max_step: 5 }) catch rejected {
